@@ -1,0 +1,20 @@
+# Notes
+
+## Open questions about the spec
+- **Is a test that exits with a code other than 0 "crashed"?** The runner can't tell a failed
+  assertion from an uncaught exception, so it treats both as crashes: `--update` writes nothing from
+  either, and removes none of their entries.
+- **What removes the entries of a test that was deleted or renamed?** Stale entries go "only when
+  the test that owned them passed", and such a test never passes again. So they're kept, and each run
+  names them, for someone to delete by hand.
+- **Does a stale entry fail a run without `--update`?** Here it does, and so does a snapshot that has
+  no entry yet. So a run that passes is one after which `--update` would change nothing.
+
+## Rules that must always hold
+1. My test's snapshots are numbered 1, 2, 3 in the order of its own calls, whatever other tests do.
+2. A rewritten file is sorted by test name and then by number, and has the same bytes with one worker
+   or thirty-two.
+3. Nothing from a test that crashed or timed out is ever written.
+4. I lose an entry only if the test that owned it passed without taking it.
+5. Without `--update` no file changes, and every difference is reported and fails the run.
+6. No two writers race on a file: it's never half written, and no accepted snapshot is lost.

@@ -1,0 +1,78 @@
+// The text of a snapshot file. Each entry is a heading, and then its content split at line feeds:
+//
+//     ## adds two numbers 1
+//     | 2 + 2
+//     | = 4
+//
+// Every line of content begins with a bar, so no content can be mistaken for a heading. Content
+// that ends in a line feed has a bare bar as its last line.
+import ./snapshots { Content, Snapshots, TestName }
+
+pub table Flaw | message: LogLine {
+  stray_line   | "expected a heading such as `## name 1`, or content below one"
+  bad_heading  | "a heading needs a test's name and a number"
+  out_of_order | "a test's entries have to be numbered 1, 2, 3 in order"
+  no_content   | "this heading has no content below it"
+}
+
+pub data Damaged { line_number: Int, flaw: Flaw }
+
+Damaged is Shown {
+  fn text(self) -> LogLine { "line {@line_number}: {@flaw.message}" }
+}
+
+pub fn render(snapshots: Snapshots) -> List<u8> {
+  var file = List<u8>()
+  for test in snapshots.tests() {
+    for index, content in snapshots.of(test) {
+      if not file.is_empty() { file.push('\n') }
+      file.extend("## {test} {index + 1}\n")
+      for line in content.split('\n') {
+        file.extend(if line.is_empty() { "|" } else { "| " })
+        file.extend(line)
+        file.push('\n')
+      }
+    }
+  }
+
+  file
+}
+
+// Fails with Damaged at anything that it doesn't understand, since a rewrite would lose that.
+pub fn parse(file: [u8]) -> Snapshots {
+  lines = file.split('\n').list()
+  var snapshots = Snapshots.new(), at = 0
+  while at < lines.size {
+    heading = lines[at]
+    at += 1
+    if heading.is_empty() { continue }
+
+    line_number = at
+    (test, number) = parse_heading(heading) catch flaw { fail Damaged { line_number, flaw } }
+    if number != snapshots.of(test).size + 1 { fail Damaged { line_number, flaw: :out_of_order } }
+
+    var content = List<u8>()
+    while at < lines.size and content_of(lines[at]) is some(text) {
+      if at > line_number { content.push('\n') }
+      content.extend(text)
+      at += 1
+    }
+
+    if at == line_number { fail Damaged { line_number, flaw: :no_content } }
+    _ = snapshots.add(test, content)
+  }
+
+  snapshots
+}
+
+fn parse_heading(line: [u8]) -> (TestName, Int) {
+  title = line.strip_prefix("## ") else fail Flaw.stray_line
+  text = title.utf8() else fail Flaw.bad_heading
+  (name, some(digits)) = text.cut_last(' ') else fail Flaw.bad_heading
+  test = TestName.of(name) else fail Flaw.bad_heading
+  (test, digits.parse_digits(10) else fail Flaw.bad_heading)
+}
+
+fn content_of(line: [u8]) -> [u8]? {
+  if line == "|" { line[1..] } else { line.strip_prefix("| ") }
+}

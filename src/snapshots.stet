@@ -38,3 +38,11 @@ pub fn Snapshots.tests(self) -> List<TestName> {
 
   @by_test.keys().filter(test => @of(test).size > 0).sorted()
 }
+
+// Replaces all of the test's snapshots.
+pub fn Snapshots.set(edit self, test: TestName, contents: [Content]) {
+  claim @of(test) == contents
+  claim every other: TestName { other == test or @of(other) == (old self).of(other) }
+
+  if contents.is_empty() { _ = @by_test.swap_remove(test) } else { @by_test[test] = copy contents }
+}

@@ -1,0 +1,129 @@
+// The one task that reads, compares and rewrites snapshot files. Other tasks call it by its
+// mailbox.
+import io
+import system
+import tasks
+import server/mailbox
+import ./book { Book, Comparison }
+import ./module { Module, snapshot_file }
+import ./outcome { Outcome }
+import ./snap_file
+import ./snapshots { Content, Snapshots, TestName }
+
+pub type Mode = check | update
+
+pub data Test { module: Module, name: TestName }
+
+// A snapshot file couldn't be read or written.
+pub data FileTrouble { message: Text }
+
+type Request = open(Module) | record(Test, Content) | finish(Test, Outcome) | close(Module)
+
+type Reply =
+  | opened(saved_tests: List<TestName>)
+  | recorded(Comparison)
+  | finished(stale: List<Comparison>)
+  | closed(was_written: Bool)
+  | trouble(FileTrouble)
+
+pub shared port Inbox = mailbox.Mailbox<Request, Reply>
+
+// Reads the module's file, and returns the names of the tests that have entries in it.
+pub fn open(module: Module) -> List<TestName> {
+  match mailbox.call(Inbox, :open(module)) {
+    :opened(saved_tests) => saved_tests
+    :trouble(trouble) => fail trouble
+    else => panic("the reply fits the request")
+  }
+}
+
+// Numbers and compares the next snapshot of a test whose module is open.
+pub fn record(test: Test, take content: Content) -> Comparison {
+  :recorded(comparison) =
+    mailbox.call(Inbox, :record(test, content)) else panic("the reply fits the request")
+  comparison
+}
+
+// Says how a test ended, and returns its stale entries.
+pub fn finish(test: Test, outcome: Outcome) -> List<Comparison> {
+  :finished(stale) =
+    mailbox.call(Inbox, :finish(test, outcome)) else panic("the reply fits the request")
+  stale
+}
+
+// Call this when all of the module's tests have ended. Returns whether its file was rewritten.
+pub fn close(module: Module) -> Bool {
+  match mailbox.call(Inbox, :close(module)) {
+    :closed(was_written) => was_written
+    :trouble(trouble) => fail trouble
+    else => panic("the reply fits the request")
+  }
+}
+
+// Answers requests until it's canceled.
+pub fn serve(mode: Mode) {
+  var books = Map<Module, Book>()
+  mailbox.serve(Inbox, request => answer(edit books, mode, request))
+}
+
+fn answer(edit books: Map<Module, Book>, mode: Mode, request: Request) -> Reply {
+  // A run that only checks never writes a file.
+  claim if mode is :check { rewrite never called }
+  claim never uses files except [files.read, rewrite]
+
+  match request {
+    :open(module) => {
+      saved = load(module) catch e { return trouble_with(module, "read", "{e}") }
+      books[module] = Book.new(saved)
+      :opened(saved.tests())
+    }
+    :record(test, content) => {
+      edit book = books.get(test.module) else panic("the module is open")
+      :recorded(book.record(test.name, content))
+    }
+    :finish(test, outcome) => {
+      edit book = books.get(test.module) else panic("the module is open")
+      :finished(book.finish(test.name, outcome))
+    }
+    :close(module) => {
+      book = books.swap_remove(module) else panic("the module is open")
+      if mode is :check or not book.has_changes() { return :closed(false) }
+
+      rewrite(module, book) catch e { return trouble_with(module, "write", "{e}") }
+      :closed(true)
+    }
+  }
+}
+
+fn trouble_with(module: Module, action: Str, reason: Str) -> Reply {
+  :trouble(FileTrouble { message: "can't {action} {snapshot_file(module)}: {reason}" })
+}
+
+fn load(module: Module) -> Snapshots {
+  file = io.read(file_of(module)) catch e {
+    if e.reason is :missing { return Snapshots.new() }
+    fail e.reason
+  }
+
+  snap_file.parse(file)
+}
+
+// Reads the file again under its lock, to keep what another run has written since it was opened.
+fn rewrite(module: Module, book: Book) {
+  (parent, name) = module.cut_last('/')
+  {
+    io.make_folders(if name is none { "snapshots" } else { in_snapshots(parent) })
+    io.update(file_of(module), current => {
+      snap_file.render(book.applied_to(snap_file.parse(current else [])))
+    })
+  } catch io.Error(e) {
+    fail e.reason
+  }
+}
+
+fn file_of(module: Module) -> Path { in_snapshots("{module}.snap") }
+
+fn in_snapshots(below: Str) -> Path {
+  folder: Path = "snapshots"
+  folder.inside(below) else panic("a Module is a plain relative path")
+}

@@ -29,6 +29,18 @@ pub fn of(run: exec.RunResult, is_stream_whole: Bool) -> Outcome {
   }
 }
 
+pub fn Outcome.describe(self) -> Text {
+  match self {
+    :passed => "passed"
+    :exited(code) => "exited with code {code}"
+    :killed(signal) => "killed by signal {signal}"
+    :timed_out => "timed out"
+    :left_processes => "left a process running"
+    :broken_stream => "sent a malformed snapshot request"
+    :not_run(reason) => "couldn't be run: {reason}"
+  }
+}
+
 test "a test that exits with 0 once it's told that its time is up has still timed out" {
   run = exec.RunResult { status: :timed_out, complete: true, stop_result: :exited(0) }
   expect of(run, true) == :timed_out

@@ -21,7 +21,7 @@ pub fn of(run: exec.RunResult, is_stream_whole: Bool) -> Outcome {
     :exited(code) => :exited(code)
     :killed(signal) => :killed(signal)
     :timed_out => :timed_out
-    :not_runnable => :not_run("it's missing or isn't executable")
+    :not_runnable => :not_run("it isn't a program, or has no #! line")
     :failed(cause) => :not_run("{cause}")
     :needs_terminal => :not_run("it needs a terminal")
     :too_large => :not_run("it wrote too much")

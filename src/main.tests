@@ -1,6 +1,8 @@
 // These tests run the real main on a simulated machine, with scripts in place of test modules.
 import exec { Script, ScriptStep }
-import server/scenarios { CommandResult, read_file, run_command, start_command, write_file }
+import server/scenarios {
+  check_all_or_nothing, CommandResult, read_file, run_command, start_command, write_file,
+}
 
 with scenarios
 
@@ -79,5 +81,143 @@ test "a wrong command line runs nothing" {
     result = run_command(each("", "-j 0 m", "-t 0s m", "m ../m", "/bin/m"))
     expect result.exit_code == 2 and result.stdout == "" and result.stderr.starts_with("snaprun: ")
     expect Exec.calls.is_empty()
+  })
+}
+
+// The model is written from the spec's words, and calls nothing of the program's.
+
+table Word | text: Str {
+  x        | "x"
+  y        | "y"
+}
+
+type Ending = passes | fails_late | hangs | breaks_stream | was_deleted
+type Few<T> = List<T> where it.size <= 3
+
+// One test: what the file has for it, and what it does in this run. It waits before each snapshot.
+data Plan { saved: Few<Word>, calls: Few<(u8, Word)>, ending: Ending }
+
+fn Plan.taken(self) -> List<Word> { @calls.map(((_, word)) => word) }
+
+fn Plan.script(self) -> Script {
+  steps = @calls.flat_map(((wait, word)) => [ScriptStep.sleep(1ms * Int(wait)), snap(word.text)])
+  match @ending {
+    :passes | :was_deleted => Script { steps }
+    :fails_late => Script { steps, code: 1 }
+    :hangs => Script { steps: steps + [:sleep(1h)] }
+    :breaks_stream => Script { steps: steps + [:stdout("\u{1e}snapshot 9\nshort")] }
+  }
+}
+
+// Test i is named ti, so these are in sorted order.
+fn model_file(entries: [List<Word>]) -> Text {
+  var parts = List<Text>()
+  for test, words in entries {
+    for index, word in words { parts.push("## t{test} {index + 1}\n| {word.text}\n") }
+  }
+
+  parts.join("\n")
+}
+
+// The tests are listed in reverse, after one that keeps the list from being empty.
+fn install(module: Str, plans: [Plan]) {
+  var tests: List<(Text, Script)> = [("z", passes([]))]
+  for index, plan in reverse plans {
+    if plan.ending is not :was_deleted { tests.push(("t{index}", plan.script())) }
+  }
+
+  define(module, tests)
+  write_file("snapshots/{module}.snap", model_file(plans.map(plan => plan.saved)))
+}
+
+test "the files and the exit code match a model, with any number of workers" (
+  m: [Plan; 3],
+  n: [Plan; 2],
+  updates: Bool,
+) {
+  is_green = (m[..] + n[..]).all(plan => match plan.ending {
+    :passes => updates or plan.taken() == plan.saved
+    :was_deleted => true
+    :fails_late | :hangs | :breaks_stream => false
+  })
+
+  with_tool(() => {
+    for jobs in [1, 2, 32] {
+      install("m", m)
+      install("n", n)
+      result = run_command("-j {jobs} -t 2s {if updates { "-u" } else { "" }} m n")
+      expect result.exit_code == if is_green { 0 } else { 1 }
+      for (module, plans) in [("m", m[..]), ("n", n[..])] {
+        kept = plans.map(plan => if updates and plan.ending is :passes {
+          plan.taken()
+        } else {
+          plan.saved
+        })
+
+        expect read_file("snapshots/{module}.snap") == model_file(kept)
+      }
+    }
+  })
+}
+
+test "the entries of a test that's no longer listed are kept and named" {
+  with_tool(() => {
+    define("m", [("a", passes([]))])
+    write_file(file, "## gone 1\n| x\n## a 1\n| y\n")
+    expect run_command("-u m") == CommandResult {
+      stdout: """
+        kept   m: gone (it has entries, but isn't listed)
+        accept m: a (1 stale)
+        wrote  {file}
+
+        1 test: 0 ok, 1 accepted
+
+        """,
+    }
+
+    expect read_file(file) == "## gone 1\n| x\n"
+  })
+}
+
+test "a run that's interrupted leaves an unfinished module's file as it was" {
+  with_tool(() => {
+    define("m", [("a", passes(["new"])), ("b", Script { steps: [snap("new"), :sleep(1m)] })])
+    write_file(file, "## b 1\n| old\n")
+    process = start_command("-u -j2 m")
+    scenarios.wait(1s)
+    process.signal(each(:int, :term, :kill))
+    scenarios.wait(2m)
+    expect process.stdout() == "accept m: a (1 new)\n"
+    expect read_file(file) == "## b 1\n| old\n"
+  })
+}
+
+test "whatever fails during an update, the file is the old one or the new one" {
+  with_tool(() => {
+    define("m", [("a", passes(["new", "newer"]))])
+    write_file(file, "## a 1\n| x\n\n## a 2\n| y\n\n## a 3\n| stale\n\n## gone 1\n| kept\n")
+    check_all_or_nothing("-u m")
+  })
+}
+
+// `:error` includes killing just one test, after which the other's snapshots are rightly accepted.
+// The model covers that, and the test above covers its disk errors.
+test "the tests of a module reach its file in one step" {
+  with_tool(() => {
+    define("m", [("a", passes(["new"])), ("b", passes([]))])
+    write_file(file, "## b 1\n| stale\n\n## gone 1\n| kept\n")
+    check_all_or_nothing("-u -j2 m", except: [:error])
+  })
+}
+
+// A module may list different tests in each run, as when a variable picks a shard.
+test "two updates of one file at once keep each other's snapshots" {
+  with_tool(() => {
+    define("m", [("b", passes(["second"]))])
+    Exec.register_once("./m", Script { steps: [:stdout("a\n")] }, ["--list"])
+    Exec.register("./m", Script { steps: [snap("first"), :sleep(each(0s, 1s))] }, ["--run", "a"])
+    processes = [start_command("-u m"), start_command("-u m")]
+    for process in processes { expect process.wait_for_exit(1m) == 0 }
+    expect read_file(file) == "## a 1\n| first\n\n## b 1\n| second\n"
   })
 }

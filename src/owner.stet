@@ -68,8 +68,8 @@ pub fn serve(mode: Mode) {
 
 fn answer(edit books: Map<Module, Book>, mode: Mode, request: Request) -> Reply {
   // A run that only checks never writes a file.
-  claim if mode is :check { rewrite never called }
-  claim never uses files except [files.read, rewrite]
+  claim if mode is :check { save never called }
+  claim never uses files except [files.read, save]
 
   match request {
     :open(module) => {
@@ -87,10 +87,9 @@ fn answer(edit books: Map<Module, Book>, mode: Mode, request: Request) -> Reply 
     }
     :close(module) => {
       book = books.swap_remove(module) else panic("the module is open")
-      if mode is :check or not book.has_changes() { return :closed(false) }
+      if mode is :check { return :closed(false) }
 
-      rewrite(module, book) catch e { return trouble_with(module, "write", "{e}") }
-      :closed(true)
+      :closed(save(module, book) catch e { return trouble_with(module, "write", "{e}") })
     }
   }
 }
@@ -108,17 +107,30 @@ fn load(module: Module) -> Snapshots {
   snap_file.parse(file)
 }
 
-// Reads the file again under its lock, to keep what another run has written since it was opened.
-fn rewrite(module: Module, book: Book) {
-  (parent, name) = module.cut_last('/')
+// Returns whether the file had to be rewritten. One that didn't is still synced, since an earlier
+// run may have written it and then failed to make that last.
+fn save(module: Module, book: Book) -> Bool {
   {
-    io.make_folders(if name is none { "snapshots" } else { in_snapshots(parent) })
-    io.update(file_of(module), current => {
-      snap_file.render(book.applied_to(snap_file.parse(current else [])))
-    })
+    if book.has_changes() {
+      rewrite(module, book)
+    } else if io.exists(file_of(module)) {
+      io.sync(file_of(module))
+      io.sync_parent(file_of(module))
+    }
   } catch io.Error(e) {
     fail e.reason
   }
+
+  book.has_changes()
+}
+
+// Reads the file again under its lock, to keep what another run has written since it was opened.
+fn rewrite(module: Module, book: Book) {
+  (parent, name) = module.cut_last('/')
+  io.make_folders(if name is none { "snapshots" } else { in_snapshots(parent) })
+  io.update(file_of(module), current => {
+    snap_file.render(book.applied_to(snap_file.parse(current else [])))
+  })
 }
 
 fn file_of(module: Module) -> Path { in_snapshots("{module}.snap") }

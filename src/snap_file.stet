@@ -76,3 +76,10 @@ fn parse_heading(line: [u8]) -> (TestName, Int) {
 fn content_of(line: [u8]) -> [u8]? {
   if line == "|" { line[1..] } else { line.strip_prefix("| ") }
 }
+
+// A file's bytes depend only on which snapshots each test has, and not on when they were added.
+pub proof fn order_of_arrival_is_hidden(a: Snapshots, b: Snapshots) {
+  require every test: TestName { a.of(test) == b.of(test) }
+  claim render(a) == render(b)
+  proof same_members_sorted(a.tests(), b.tests(), (x, y) => x < y)
+}

@@ -1,33 +1,12 @@
 #!/bin/sh
 # Runs the built program, $PROGRAM, on real processes. It starts in an empty folder.
 set -eu
-
-# Runs the program, saves what it prints in the file out, and checks its exit code.
-expect_exit() {
-  expected_code=$1
-  shift
-  code=0
-  "$PROGRAM" "$@" > out 2>&1 || code=$?
-  if [ "$code" != "$expected_code" ]; then
-    echo "$*: expected exit code $expected_code, but got $code: $(cat out)"
-    exit 1
-  fi
-}
-
-expect_text() {
-  grep -qF -- "$1" out || { echo "expected '$1', but got: $(cat out)"; exit 1; }
-}
+. "$(dirname "$0")/helpers.sh"
 
 mkdir t
-cat > t/m <<'END'
-#!/bin/sh
-snapshot() { printf '\036snapshot %d\n%s\036' "${#1}" "$1"; }
-case "$1" in
-  --list) echo 'a test' ;;
-  --run) printf noise; snapshot "$2"; snapshot "$WORD" ;;
-esac
+write_module t/m "'a test'" <<'END'
+printf noise; snapshot "$2"; snapshot "$WORD"
 END
-chmod +x t/m
 
 export WORD=before
 expect_exit 1 t/m

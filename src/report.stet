@@ -68,10 +68,10 @@ pub fn Tally.exit_code(self) -> u8 {
 
 pub fn Tally.summary(self) -> Text {
   total = @ok + @accepted + @differs + @failed
-  var text = "\n{total.with_noun("test", "tests")}: {@ok} ok"
-  if @accepted > 0 { text.add(", {@accepted} accepted") }
-  if @differs > 0 { text.add(", {@differs} with differences") }
-  if @failed > 0 { text.add(", {@failed} failed") }
+  var text = "\n{total.with_noun("test", "tests")}: {@ok.with_commas()} ok"
+  if @accepted > 0 { text.add(", {@accepted.with_commas()} accepted") }
+  if @differs > 0 { text.add(", {@differs.with_commas()} with differences") }
+  if @failed > 0 { text.add(", {@failed.with_commas()} failed") }
   if @errors > 0 { text.add("; {@errors.with_noun("error", "errors")}") }
   if @differs > 0 {
     text.add("\nTo accept the differences, run again with --update.")
@@ -99,7 +99,7 @@ fn describe_test(tested: Tested, verdict: Verdict) -> Text {
     :accepted => headline(verdict.label, "{title} ({count_changes(tested.differences)})")
     :differs => headline(verdict.label, title) + describe_differences(tested.differences)
     :failed => headline(verdict.label, "{title} ({tested.outcome.describe()})")
-      + describe_differences(tested.differences)
+      + describe_first_differences(tested.differences)
       + describe_printing(tested.printed)
   }
 }
@@ -123,6 +123,13 @@ fn describe_differences(differences: [Comparison]) -> Text {
   differences
     .map(one => "  snapshot {one.number}, {change_of(one).name}:\n" + indented(hunks(one)))
     .join("")
+}
+
+// A failed test's differences are only clues, and one that was stuck in a loop may have millions.
+fn describe_first_differences(differences: [Comparison]) -> Text {
+  shown = differences.first_items(10)
+  rest = differences.size - shown.size
+  describe_differences(shown) + if rest > 0 { "  and {rest.with_commas()} more\n" } else { "" }
 }
 
 // A missing last line feed is only worth a remark if the other side has one.

@@ -51,6 +51,14 @@ test "a failed test shows what it took and printed, even in an update" (mode: Mo
     """
 }
 
+test "a failed test shows ten differences, and one that passed shows them all" {
+  differences = List.filled_by(1234, index => difference(index + 1, none, "x"))
+  expect describe(tested(:passed, differences), :check).count("  snapshot ") == 1234
+
+  text = describe(tested(:timed_out, differences), :check)
+  expect text.count("  snapshot ") == 10 and text.ends_with("+x\n  and 1,224 more\n")
+}
+
 test "any difference shows as an added or a removed line" (saved: Content?, taken: Content?) {
   lines = hunks(Comparison { number: 1, saved, taken }).split('\n').map(line => copy line)
   expect lines.any(line => line.starts_with("+") or line.starts_with("-")) == (saved != taken)

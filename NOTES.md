@@ -18,3 +18,20 @@
 4. I lose an entry only if the test that owned it passed without taking it.
 5. Without `--update` no file changes, and every difference is reported and fails the run.
 6. No two writers race on a file: it's never half written, and no accepted snapshot is lost.
+
+## Other rules
+- A test also fails if it sends a malformed request, or if a process that it started is still running
+  a second after it exits, since some of its snapshots may then be missing. That process is stopped.
+- A test that times out gets SIGTERM, and SIGKILL a second later. It has failed even if it then exits
+  with 0. The timeout also applies to `--list`.
+- Tests run in the runner's working folder, with its environment and no input.
+- A test's name is UTF-8 with no ASCII control characters. Names are sorted by their bytes.
+- A module that lists no tests, or a name twice, is an error. So is one whose snapshot file is damaged,
+  even with `--update`, since a rewrite could lose entries. The other modules still run.
+- A MODULE can't be an absolute path or contain `..`. One that's named twice runs once.
+- A module's file is written once, when its last test has ended, and only if an entry changed. So an
+  interrupted run saves nothing for its unfinished modules, even for tests that it showed as `accept`.
+- A file whose last entry is removed stays, empty.
+- Snapshots are compared byte for byte. The report shows control characters and invalid UTF-8 as `\x1b`.
+- Results are printed as tests end, so their order can vary. A failed test shows its first ten
+  differences, and the last 64 KiB that it printed.

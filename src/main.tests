@@ -3,6 +3,7 @@ import exec { Script, ScriptStep }
 import server/scenarios {
   check_all_or_nothing, CommandResult, read_file, run_command, start_command, write_file,
 }
+import ./model { Call, Ending, Few, Plan, Word }
 
 with scenarios
 
@@ -84,80 +85,96 @@ test "a wrong command line runs nothing" {
   })
 }
 
-// The model is written from the spec's words, and calls nothing of the program's.
+// Each request comes in two writes, so that other tests' output can land in the middle of it.
+fn script_of(plan: Plan) -> Script {
+  var steps = List<ScriptStep>()
+  for at, word in plan.taken() {
+    steps.push(:stdout("\u{1e}snapshot {word.text.size}"))
+    steps.push(:sleep(1ms * Int(plan.calls[at].wait_ms)))
+    steps.push(:stdout("\n{word.text}\u{1e}"))
+  }
 
-table Word | text: Str {
-  x        | "x"
-  y        | "y"
-}
-
-type Ending = passes | fails_late | hangs | breaks_stream | was_deleted
-type Few<T> = List<T> where it.size <= 3
-
-// One test: what the file has for it, and what it does in this run. It waits before each snapshot.
-data Plan { saved: Few<Word>, calls: Few<(u8, Word)>, ending: Ending }
-
-fn Plan.taken(self) -> List<Word> { @calls.map(((_, word)) => word) }
-
-fn Plan.script(self) -> Script {
-  steps = @calls.flat_map(((wait, word)) => [ScriptStep.sleep(1ms * Int(wait)), snap(word.text)])
-  match @ending {
+  match plan.ending {
     :passes | :was_deleted => Script { steps }
     :fails_late => Script { steps, code: 1 }
     :hangs => Script { steps: steps + [:sleep(1h)] }
-    :breaks_stream => Script { steps: steps + [:stdout("\u{1e}snapshot 9\nshort")] }
+    :breaks_stream => Script { steps: steps + [:stdout(model.broken_request)] }
   }
-}
-
-// Test i is named ti, so these are in sorted order.
-fn model_file(entries: [List<Word>]) -> Text {
-  var parts = List<Text>()
-  for test, words in entries {
-    for index, word in words { parts.push("## t{test} {index + 1}\n| {word.text}\n") }
-  }
-
-  parts.join("\n")
 }
 
 // The tests are listed in reverse, after one that keeps the list from being empty.
 fn install(module: Str, plans: [Plan]) {
   var tests: List<(Text, Script)> = [("z", passes([]))]
   for index, plan in reverse plans {
-    if plan.ending is not :was_deleted { tests.push(("t{index}", plan.script())) }
+    if plan.ending is not :was_deleted { tests.push(("t{index}", script_of(plan))) }
   }
 
   define(module, tests)
-  write_file("snapshots/{module}.snap", model_file(plans.map(plan => plan.saved)))
+  write_file("snapshots/{module}.snap", model.file(plans.map(plan => plan.saved)))
 }
 
-test "the files and the exit code match a model, with any number of workers" (
-  m: [Plan; 3],
-  n: [Plan; 2],
-  updates: Bool,
-) {
-  is_green = (m[..] + n[..]).all(plan => match plan.ending {
-    :passes => updates or plan.taken() == plan.saved
-    :was_deleted => true
-    :fails_late | :hangs | :breaks_stream => false
-  })
+// Splits a report into its headlines, each with the indented lines below it.
+fn parts_of(text: Str) -> List<Text> {
+  var parts = List<Text>()
+  for line in text.split('\n') {
+    if not line.starts_with(" ") { parts.push("") }
+    parts[parts.size - 1].add("{line}\n")
+  }
 
+  parts
+}
+
+fn expect_model(m: [Plan], n: [Plan], updates: Bool) {
+  parts = model.report("m", m, updates) + model.report("n", n, updates)
   with_tool(() => {
     for jobs in [1, 2, 32] {
       install("m", m)
       install("n", n)
       result = run_command("-j {jobs} -t 2s {if updates { "-u" } else { "" }} m n")
-      expect result.exit_code == if is_green { 0 } else { 1 }
-      for (module, plans) in [("m", m[..]), ("n", n[..])] {
-        kept = plans.map(plan => if updates and plan.ending is :passes {
-          plan.taken()
-        } else {
-          plan.saved
-        })
+      expect result.exit_code == model.exit_code(m + n, updates)
+      expect read_file("snapshots/m.snap") == model.file_after(m, updates)
+      expect read_file("snapshots/n.snap") == model.file_after(n, updates)
 
-        expect read_file("snapshots/{module}.snap") == model_file(kept)
-      }
+      (results, summary) = result.stdout.cut_text("\n\n")
+      expect parts_of(results).sorted() == parts.sorted()
+      expect summary == model.summary(parts)
+      expect result.stderr == ""
     }
   })
+}
+
+test "the files, the report and the exit code match a model, with any number of workers" (
+  m: [Plan; 3],
+  n: [Plan; 2],
+  updates: Bool,
+) {
+  expect_model(m, n, updates)
+}
+
+fn plan_of(saved: Few<Word>, taken: [Word], ending: Ending = :passes) -> Plan {
+  Plan { saved, calls: taken.map(word => Call { word }), ending }
+}
+
+test "any two contents that aren't the same bytes differ, even by a last line feed" {
+  expect_model([plan_of([each(Word.all)], [each(Word.all)])], [], each(false, true))
+}
+
+test "an empty snapshot takes a number like any other" {
+  expect_model(
+    [plan_of([], [:empty, :x, :empty])],
+    [plan_of([:x], [:empty, :x])],
+    each(false, true),
+  )
+}
+
+test "stale entries are reported however many other differences there are" {
+  plans = List.filled_by(6, changed => plan_of(List.filled(6, :x), List.filled(changed, :y)))
+  expect_model(plans, [], each(false, true))
+}
+
+test "every test that has entries but isn't listed is named" {
+  gone = plan_of([:x, :y], [], :was_deleted)
+  expect_model([gone, plan_of([:x], []), gone, gone], [gone, gone], each(false, true))
 }
 
 test "the entries of a test that's no longer listed are kept and named" {

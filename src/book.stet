@@ -13,7 +13,17 @@ pub type Book {
 // stale one has nothing taken.
 pub data Comparison { number: Int, saved: Content?, taken: Content? }
 
-pub fn Comparison.differs(self) -> Bool { @saved != @taken }
+pub fn Comparison.differs(self) -> Bool {
+  // Nothing is overlooked: two sides only match if they have the same bytes, to the last one.
+  claim result != match (@saved, @taken) {
+    (some(saved), some(taken)) => saved.size == taken.size
+      and every at in 0..saved.size { saved[at] == taken[at] }
+    (none, none) => true
+    else => false
+  }
+
+  @saved != @taken
+}
 
 pub fn Book.new(take saved: Snapshots) -> Book {
   claim result.saved == old saved and result.passed.is_empty()
@@ -49,6 +59,14 @@ pub fn Book.finish(edit self, test: TestName, outcome: Outcome) -> List<Comparis
     identical(@passed, old @passed) and result.is_empty()
   }
 
+  // The stale entries are the saved ones past the last that it took, each with its own number.
+  claim every at, entry in result {
+    entry.number == (old @running).of(test).size + at + 1
+      and entry.saved == @saved.of(test).get(entry.number - 1)
+      and entry.taken is none
+  }
+
+  claim @running.of(test).is_empty()
   claim every other: TestName {
     other == test
       or (@passed.get(other) == (old @passed).get(other)
@@ -63,6 +81,13 @@ pub fn Book.finish(edit self, test: TestName, outcome: Outcome) -> List<Comparis
 
   var stale = List<Comparison>()
   for index, saved in @saved.of(test) {
+    invariant stale.size == max(index - taken.size, 0)
+    invariant every at, entry in stale {
+      entry.number == taken.size + at + 1
+        and entry.saved == @saved.of(test).get(entry.number - 1)
+        and entry.taken is none
+    }
+
     if index >= taken.size {
       stale.push(Comparison { number: index + 1, saved, taken: none })
     }
@@ -115,4 +140,21 @@ fn after_test(before: Book, test: TestName, content: Content, outcome: Outcome) 
   _ = book.record(test, content)
   _ = book.finish(test, outcome)
   book
+}
+
+// A test that passes has no difference and no stale entry just when it took exactly its saved
+// snapshots. This is only here for its claim.
+pub fn is_quiet_just_when_unchanged(saved: Snapshots, test: TestName, taken: [Content]) -> Bool {
+  claim result
+
+  var book = Book.new(saved), is_quiet = true
+  for at, content in taken {
+    invariant identical(book.saved, saved) and book.running.of(test) == taken[..at]
+    invariant is_quiet == taken[..at].is_prefix_of(saved.of(test))
+
+    if book.record(test, content).differs() { is_quiet = false }
+  }
+
+  stale = book.finish(test, :passed)
+  (is_quiet and stale.is_empty()) == (taken == saved.of(test))
 }

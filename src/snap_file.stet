@@ -6,6 +6,11 @@
 //
 // Every line of content begins with a bar, so no content can be mistaken for a heading. Content
 // that ends in a line feed has a bare bar as its last line.
+part proofs/snap_file
+
+import ./layout {
+  comes_before, content_line, entries_of, Entry, entry_text, file_text, heading_line, numbered,
+}
 import ./snapshots { Content, Snapshots, TestName }
 
 pub table Flaw | message: LogLine {
@@ -22,20 +27,36 @@ Damaged is Shown {
 }
 
 pub fn render(snapshots: Snapshots) -> List<u8> {
+  claim result == file_text(entries_of(snapshots, snapshots.tests()))
+
   var file = List<u8>()
-  for test in snapshots.tests() {
+  tests = snapshots.tests()
+  for done, test in tests {
+    invariant file == file_text(entries_of(snapshots, tests[..done]))
+
+    spec earlier = entries_of(snapshots, tests[..done])
+    spec own = numbered(test, snapshots.of(test))
     for index, content in snapshots.of(test) {
+      invariant file == file_text(earlier + own[..index])
+
+      proof one_more_entry(earlier + own[..index], own[index])
       if not file.is_empty() { file.push('\n') }
-      file.extend("## {test} {index + 1}\n")
-      for line in content.split('\n') {
-        file.extend(if line.is_empty() { "|" } else { "| " })
-        file.extend(line)
-        file.push('\n')
-      }
+      write_entry(edit file, test, index + 1, content)
     }
   }
 
   file
+}
+
+fn write_entry(edit file: List<u8>, test: TestName, number: Int, content: Content) {
+  claim file == old file + entry_text(Entry { test, number, content })
+
+  file.extend("## {test} {number}\n")
+  for line in content.split('\n') {
+    file.extend(if line.is_empty() { "|" } else { "| " })
+    file.extend(line)
+    file.push('\n')
+  }
 }
 
 // Fails with Damaged at anything that it doesn't understand, since a rewrite would lose that.
@@ -82,4 +103,13 @@ pub proof fn order_of_arrival_is_hidden(a: Snapshots, b: Snapshots) {
   require every test: TestName { a.of(test) == b.of(test) }
   claim render(a) == render(b)
   proof same_members_sorted(a.tests(), b.tests(), (x, y) => x < y)
+  proof same_snapshots_give_same_entries(a, b, a.tests())
+}
+
+// The entries that `render` writes are sorted by test name and then by number, with no repeats.
+pub proof fn entries_are_sorted(snapshots: Snapshots) {
+  entries = entries_of(snapshots, snapshots.tests())
+  claim every at in 1..entries.size { comes_before(entries[at - 1], entries[at]) }
+
+  sorted_tests_give_sorted_entries(snapshots, snapshots.tests())
 }

@@ -9,7 +9,9 @@
 part proofs/snap_file
 
 import ./layout {
-  comes_before, content_line, entries_of, Entry, entry_text, file_text, heading_line, numbered,
+  comes_before, content_in, content_line, contents_of, count_content_lines, entries_in, entries_of,
+  Entry, entry_text, file_text, Heading, heading_in, heading_line, is_content_line, is_numbered,
+  is_sound, numbered, saved_in, without_bar,
 }
 import ./snapshots { Content, Snapshots, TestName }
 
@@ -61,25 +63,39 @@ fn write_entry(edit file: List<u8>, test: TestName, number: Int, content: Conten
 
 // Fails with Damaged at anything that it doesn't understand, since a rewrite would lose that.
 pub fn parse(file: [u8]) -> Snapshots {
+  claim succeeds == is_sound(file)
+  claim if succeeds {
+    every test: TestName { result.of(test) == saved_in(file, test) }
+  }
+
   lines = file.split('\n').list()
   var snapshots = Snapshots.new(), at = 0
+  spec var done = List<Entry>()
   while at < lines.size {
+    invariant 0 <= at <= lines.size and is_numbered(done)
+    invariant entries_in(lines) == prefixed(done, entries_in(lines[at..]))
+    invariant every test: TestName { snapshots.of(test) == contents_of(done, test) }
+
     heading = lines[at]
+    proof first_line(lines, at)
     at += 1
     if heading.is_empty() { continue }
 
     line_number = at
     (test, number) = parse_heading(heading) catch flaw { fail Damaged { line_number, flaw } }
-    if number != snapshots.of(test).size + 1 { fail Damaged { line_number, flaw: :out_of_order } }
-
-    var content = List<u8>()
-    while at < lines.size and content_of(lines[at]) is some(text) {
-      if at > line_number { content.push('\n') }
-      content.extend(text)
-      at += 1
+    proof if entries_in(lines) is some(entries) {
+      prove entries[..done.size] == done and entries[done.size].test == test
+      prove entries[done.size].number == number
     }
 
-    if at == line_number { fail Damaged { line_number, flaw: :no_content } }
+    if number != snapshots.of(test).size + 1 { fail Damaged { line_number, flaw: :out_of_order } }
+
+    (content, line_count) = parse_content(lines[at..])
+    if line_count == 0 { fail Damaged { line_number, flaw: :no_content } }
+
+    proof read_one_more(done, Entry { test, number, content })
+    spec done = done + [Entry { test, number, content }]
+    at += line_count
     _ = snapshots.add(test, content)
   }
 
@@ -87,11 +103,32 @@ pub fn parse(file: [u8]) -> Snapshots {
 }
 
 fn parse_heading(line: [u8]) -> (TestName, Int) {
+  claim succeeds == (heading_in(line) is not none)
+  claim if succeeds {
+    heading_in(line) == Heading { test: result.0, number: result.1 }
+  }
+
   title = line.strip_prefix("## ") else fail Flaw.stray_line
   text = title.utf8() else fail Flaw.bad_heading
   (name, some(digits)) = text.cut_last(' ') else fail Flaw.bad_heading
   test = TestName.of(name) else fail Flaw.bad_heading
   (test, digits.parse_digits(10) else fail Flaw.bad_heading)
+}
+
+// Returns the content that the lines begin with, and how many of them it takes.
+fn parse_content(lines: [[u8]]) -> (Content, Int) {
+  claim result.1 == count_content_lines(lines) and result.0 == content_in(lines[..result.1])
+
+  var content = List<u8>(), count = 0
+  while count < lines.size and content_of(lines[count]) is some(text) {
+    invariant 0 <= count <= count_content_lines(lines) and content == content_in(lines[..count])
+
+    if count > 0 { content.push('\n') }
+    content.extend(text)
+    count += 1
+  }
+
+  (content, count)
 }
 
 fn content_of(line: [u8]) -> [u8]? {

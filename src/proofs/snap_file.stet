@@ -33,3 +33,34 @@ proof fn same_snapshots_give_same_entries(a: Snapshots, b: Snapshots, tests: [Te
     same_snapshots_give_same_entries(a, b, tests[..tests.size - 1])
   }
 }
+
+// ## Reading
+
+spec fn prefixed(done: [Entry], rest: List<Entry>?) -> List<Entry>? { done + try rest }
+
+proof fn first_line(lines: [List<u8>], at: Int) {
+  require 0 <= at < lines.size
+
+  below = lines[at + 1..]
+  count = count_content_lines(below)
+  claim entries_in(lines[at..])
+    == if lines[at].size == 0 {
+      entries_in(below)
+    } else if heading_in(lines[at]) is some(heading) and count > 0 {
+      prefixed(
+        [Entry { test: heading.test, number: heading.number, content: content_in(below[..count]) }],
+        entries_in(lines[at + 1 + count..]),
+      )
+    } else {
+      none
+    }
+}
+
+proof fn read_one_more(done: [Entry], entry: Entry) {
+  require is_numbered(done), entry.number == contents_of(done, entry.test).size + 1
+  claim is_numbered(done + [entry])
+  claim every test: TestName {
+    contents_of(done + [entry], test)
+      == contents_of(done, test) + if entry.test == test { [entry.content] } else { [] }
+  }
+}

@@ -10,8 +10,8 @@ part proofs/snap_file
 
 import ./layout {
   comes_before, content_in, content_line, contents_of, count_content_lines, entries_in, entries_of,
-  Entry, entry_text, file_text, Heading, heading_in, heading_line, is_content_line, is_numbered,
-  is_sound, numbered, saved_in, without_bar,
+  Entry, entry_text, file_text, Heading, heading_in, heading_line, is_content_line, is_name,
+  is_numbered, is_sound, numbered, saved_in, without_bar,
 }
 import ./snapshots { Content, Snapshots, TestName }
 
@@ -31,6 +31,9 @@ Damaged is Shown {
 pub fn render(snapshots: Snapshots) -> List<u8> {
   claim result == file_text(entries_of(snapshots, snapshots.tests()))
 
+  // The file has every snapshot and nothing else, whatever bytes are in their names and contents.
+  claim is_sound(result) and every test: TestName { saved_in(result, test) == snapshots.of(test) }
+
   var file = List<u8>()
   tests = snapshots.tests()
   for done, test in tests {
@@ -47,6 +50,8 @@ pub fn render(snapshots: Snapshots) -> List<u8> {
     }
   }
 
+  proof all_entries_are_there(snapshots, tests)
+  proof entries_read_back(entries_of(snapshots, tests), "")
   file
 }
 
@@ -149,4 +154,9 @@ pub proof fn entries_are_sorted(snapshots: Snapshots) {
   claim every at in 1..entries.size { comes_before(entries[at - 1], entries[at]) }
 
   sorted_tests_give_sorted_entries(snapshots, snapshots.tests())
+}
+
+// A file reads back as it was written.
+pub proof fn reads_back(snapshots: Snapshots, test: TestName) {
+  claim parse(render(snapshots)).of(test) == snapshots.of(test)
 }

@@ -4,9 +4,9 @@ import ./outcome { Outcome }
 import ./snapshots { Content, Snapshots, TestName }
 
 pub type Book {
-  pub readonly saved: Snapshots,         // What the file held when the run began.
-  running: Snapshots,                    // What the unfinished tests have taken so far.
-  passed: Map<TestName, List<Content>>,  // Only these can reach the file.
+  pub readonly saved: Snapshots,  // What the file held when the run began.
+  pub readonly running: Snapshots,  // What the unfinished tests have taken so far.
+  pub readonly passed: Map<TestName, List<Content>>,  // Only these can reach the file.
 }
 
 // One numbered snapshot, as it was saved and as it was taken. A new one has nothing saved, and a

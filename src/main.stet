@@ -10,6 +10,13 @@ import ./pool { Jobs, Limits }
 import ./report { News, Tally }
 import ./runner
 
+// Without --update, the runner changes no file. What the tests do is up to them.
+claim before owner.save(_, _) {
+  any cli.read<Options>(_, _, _, _, _) returned options { options.update }
+}
+
+claim never uses files except [files.read, owner.save, pool.start]
+
 // Runs each test of each MODULE in its own process, and checks its snapshots against
 // snapshots/MODULE.snap. `MODULE --list` has to name its tests, and `MODULE --run NAME` to run one.
 data Options {

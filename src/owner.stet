@@ -5,6 +5,7 @@ import system
 import tasks
 import server/mailbox
 import ./book { Book, Comparison }
+import ./layout { is_sound, saved_in }
 import ./module { Module, snapshot_file }
 import ./outcome { Outcome }
 import ./snap_file
@@ -71,6 +72,35 @@ fn answer(edit books: Map<Module, Book>, mode: Mode, request: Request) -> Reply 
   claim if mode is :check { save never called }
   claim never uses files except [files.read, save]
 
+  // A request is carried out on its own module's book, and leaves the others alone.
+  claim every other: Module {
+    other == module_of(request) or identical(books.get(other), (old books).get(other))
+  }
+
+  spec was_open = (old books).get(module_of(request))
+  claim match request {
+    :open(module) => if result is :opened(saved_tests) {
+      last load(module) returned saved
+        and identical(books.get(module), Book.new(saved))
+        and saved_tests == saved.tests()
+    } else {
+      load(module) failed _
+    }
+    :record(test, content) => was_open is some(was)
+      and books.get(test.module) is some(now)
+      and identical((now, result), with_snapshot(was, test.name, content))
+    :finish(test, outcome) => was_open is some(was)
+      and books.get(test.module) is some(now)
+      and identical((now, result), with_ending(was, test.name, outcome))
+    :close(module) => if result is :closed(was_written) {
+      if mode is :check { not was_written } else { save(module) returned was_written }
+    } else {
+      save(module) failed _
+    }
+  }
+
+  claim before save(module, book) { request == :close(module) and identical(was_open, book) }
+
   match request {
     :open(module) => {
       saved = load(module) catch e { return trouble_with(module, "read", "{e}") }
@@ -94,11 +124,42 @@ fn answer(edit books: Map<Module, Book>, mode: Mode, request: Request) -> Reply 
   }
 }
 
+spec fn module_of(request: Request) -> Module {
+  match request {
+    :open(module) | :close(module) => module
+    :record(test, _) | :finish(test, _) => test.module
+  }
+}
+
+// These two are only for `answer`'s claims, which can't call a method that edits a book.
+fn with_snapshot(book: Book, test: TestName, content: Content) -> (Book, Reply) {
+  var after = copy book
+  comparison = after.record(test, content)
+  (after, :recorded(comparison))
+}
+
+fn with_ending(book: Book, test: TestName, outcome: Outcome) -> (Book, Reply) {
+  var after = copy book
+  stale = after.finish(test, outcome)
+  (after, :finished(stale))
+}
+
 fn trouble_with(module: Module, action: Str, reason: Str) -> Reply {
   :trouble(FileTrouble { message: "can't {action} {snapshot_file(module)}: {reason}" })
 }
 
 fn load(module: Module) -> Snapshots {
+  // Only a file that's missing counts as empty.
+  claim before io.read(path, _) { path == file_of(module) }
+  claim if succeeds {
+    if last io.read returned file {
+      is_sound(file) and every test: TestName { result.of(test) == saved_in(file, test) }
+    } else {
+      io.read failed io.Error { reason: :missing, .. }
+        and every test: TestName { result.of(test).is_empty() }
+    }
+  }
+
   file = io.read(file_of(module)) catch e {
     if e.reason is :missing { return Snapshots.new() }
     fail e.reason
@@ -110,6 +171,17 @@ fn load(module: Module) -> Snapshots {
 // Returns whether the file had to be rewritten. One that didn't is still synced, since an earlier
 // run may have written it and then failed to make that last.
 fn save(module: Module, book: Book) -> Bool {
+  // A book with changes is written, and one without isn't. Nothing else replaces or removes a file.
+  claim before rewrite(into, from) {
+    into == module and identical(from, book) and book.has_changes()
+  }
+
+  claim if succeeds {
+    result == book.has_changes() and result == (rewrite returned _)
+  }
+
+  claim never uses files except [files.read, io.sync, io.sync_parent, rewrite]
+
   {
     if book.has_changes() {
       rewrite(module, book)
@@ -126,9 +198,21 @@ fn save(module: Module, book: Book) -> Bool {
 
 // Reads the file again under its lock, to keep what another run has written since it was opened.
 fn rewrite(module: Module, book: Book) {
+  claim before io.update(path, _, _, _) { path == file_of(module) }
+  claim if succeeds { io.update returned _ }
+  claim never uses files except [io.make_folders, io.update]
+
   (parent, name) = module.cut_last('/')
   io.make_folders(if name is none { "snapshots" } else { in_snapshots(parent) })
   io.update(file_of(module), current => {
+    // A test that passed gets just what it took, and any other keeps what the file has for it.
+    claim succeeds == is_sound(current else [])
+    claim if succeeds {
+      is_sound(result) and every test: TestName {
+        saved_in(result, test) == (book.passed.get(test) else saved_in(current else [], test))
+      }
+    }
+
     snap_file.render(book.applied_to(snap_file.parse(current else [])))
   })
 }

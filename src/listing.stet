@@ -41,6 +41,12 @@ pub fn list_tests(modules: [Module], limits: Limits, tell: fn(take News)) -> Lis
 }
 
 fn parse(output: [u8]) -> List<TestName> {
+  // No test is left out or made up, and no two share a name.
+  claim if succeeds { result.size > 0 and result.all_distinct(test => test) }
+  claim if succeeds {
+    result.map(test => test.bytes) == output.parts('\n').filter(line => line.size > 0)
+  }
+
   var tests = Set<TestName>(), line_number = 0
   for line in output.split('\n') {
     line_number += 1

@@ -86,8 +86,12 @@ test "a wrong command line runs nothing" {
 }
 
 // Each request comes in two writes, so that other tests' output can land in the middle of it.
-fn script_of(plan: Plan) -> Script {
+fn script_of(plan: Plan, title: Str) -> Script {
   var steps = List<ScriptStep>()
+  if plan.prints {
+    steps = [:stdout("{title}\n"), :sleep(1ms), :stderr(model.stray_request), :sleep(1ms)]
+  }
+
   for at, word in plan.taken() {
     steps.push(:stdout("\u{1e}snapshot {word.text.size}"))
     steps.push(:sleep(1ms * Int(plan.calls[at].wait_ms)))
@@ -106,7 +110,9 @@ fn script_of(plan: Plan) -> Script {
 fn install(module: Str, plans: [Plan]) {
   var tests: List<(Text, Script)> = [("z", passes([]))]
   for index, plan in reverse plans {
-    if plan.ending is not :was_deleted { tests.push(("t{index}", script_of(plan))) }
+    if plan.ending is not :was_deleted {
+      tests.push(("t{index}", script_of(plan, "{module}: t{index}")))
+    }
   }
 
   define(module, tests)
@@ -125,15 +131,15 @@ fn parts_of(text: Str) -> List<Text> {
 }
 
 fn expect_model(m: [Plan], n: [Plan], updates: Bool) {
-  parts = model.report("m", m, updates) + model.report("n", n, updates)
+  parts = model.report("m", m, updates) + model.report("t/u/N", n, updates)
   with_tool(() => {
     for jobs in [1, 2, 32] {
       install("m", m)
-      install("n", n)
-      result = run_command("-j {jobs} -t 2s {if updates { "-u" } else { "" }} m n")
+      install("t/u/N", n)
+      result = run_command("-j {jobs} -t 2s {if updates { "-u" } else { "" }} m t/u/N")
       expect result.exit_code == model.exit_code(m + n, updates)
       expect read_file("snapshots/m.snap") == model.file_after(m, updates)
-      expect read_file("snapshots/n.snap") == model.file_after(n, updates)
+      expect read_file("snapshots/t/u/N.snap") == model.file_after(n, updates)
 
       (results, summary) = result.stdout.cut_text("\n\n")
       expect parts_of(results).sorted() == parts.sorted()
@@ -170,6 +176,11 @@ test "an empty snapshot takes a number like any other" {
 test "stale entries are reported however many other differences there are" {
   plans = List.filled_by(6, changed => plan_of(List.filled(6, :x), List.filled(changed, :y)))
   expect_model(plans, [], each(false, true))
+}
+
+test "a failed test shows its own printing, and a request on standard error takes no snapshot" {
+  plans = Ending.all.map(ending => Plan { ..plan_of([:y], [:y], ending), prints: true })
+  expect_model(plans, plans, each(false, true))
 }
 
 test "every test that has entries but isn't listed is named" {

@@ -24,11 +24,14 @@ pub type Few<T> = List<T> where it.size <= 6
 pub data Call { wait_ms: u8 = 0, word: Word? }
 
 // One test: what the file has for it, and what it does in this run. A module's test i is named ti.
-pub data Plan { saved: Few<Word>, calls: Few<Call>, ending: Ending = :passes }
+pub data Plan { saved: Few<Word>, calls: Few<Call>, ending: Ending = :passes, prints: Bool = false }
 
 pub fn Plan.taken(self) -> List<Word> {
   List.filled_by(@calls.size, at => @calls[at].word else @saved.get(at) else Word.x)
 }
+
+// A test that prints begins with its title, and then this on standard error, where it's no request.
+pub const stray_request = "\u{1e}snapshot 1\nx\u{1e}\n"
 
 // All that a test which breaks its stream sends after its snapshots.
 pub const broken_request = "\u{1e}snapshot 9\nshort"
@@ -104,10 +107,20 @@ fn Plan.report(self, title: Str, updates: Bool) -> Text? {
     :passes if differences.is_empty() => "ok     {title}\n"
     :passes if updates => "accept {title} ({counts(differences)})\n"
     :passes => "DIFF   {title}\n{diffs}"
-    :fails_late => "FAIL   {title} (exited with code 1)\n{diffs}"
-    :hangs => "FAIL   {title} (timed out)\n{diffs}"
-    :breaks_stream => "FAIL   {title} (sent a malformed snapshot request)\n{diffs}  it printed:\n"
-      + indented(broken_request.split('\n').map(line => "{line}\n"))
+    :fails_late => "FAIL   {title} (exited with code 1)\n{diffs}{@printing(title)}"
+    :hangs => "FAIL   {title} (timed out)\n{diffs}{@printing(title)}"
+    :breaks_stream =>
+      "FAIL   {title} (sent a malformed snapshot request)\n{diffs}{@printing(title)}"
+  }
+}
+
+fn Plan.printing(self, title: Str) -> Text {
+  var text = if @prints { "{title}\n{stray_request}" } else { "" }
+  if @ending is :breaks_stream { text.add(broken_request) }
+  if text.is_empty() {
+    ""
+  } else {
+    "  it printed:\n" + indented(text.lines().map(line => "{line}\n"))
   }
 }
 

@@ -249,3 +249,80 @@ test "two updates of one file at once keep each other's snapshots" {
     expect read_file(file) == "## a 1\n| first\n\n## b 1\n| second\n"
   })
 }
+
+test "a module's file is written when its last test ends, while other modules still run" {
+  with_tool(() => {
+    define("m", [("a", passes(["x"]))])
+    define("n", [("a", Script { steps: [:sleep(1m)] })])
+    process = start_command("-u -j2 n m")
+    scenarios.wait(1s)
+    process.signal(:kill)
+    expect read_file(file) == "## a 1\n| x\n"
+  })
+}
+
+test "a file that's damaged during an update is an error, and is left as it is" {
+  with_tool(() => {
+    define("m", [("a", Script { steps: [snap("x"), :sleep(1m)] })])
+    process = start_command("-u m")
+    scenarios.wait(1s)
+    write_file(file, "## b 1\n")
+    expect process.wait_for_exit(2m) == 2
+    expect process.stdout() == """
+      accept m: a (1 new)
+      ERROR  m: can't write {file}: line 1: this heading has no content below it
+
+      1 test: 0 ok, 1 accepted; 1 error
+
+      """
+
+    expect read_file(file) == "## b 1\n"
+  })
+}
+
+test "a module whose list is bad or late is an error, even beside a difference" {
+  (steps, why) = each<(List<ScriptStep>, Text)>(
+    ([], "printed no tests"),
+    ([:stdout("a\na\n")], "printed \"a\" twice"),
+    ([:stdout("a\nb\r\n")], "printed a control character or invalid UTF-8 on line 2"),
+    ([:stdout("a\n"), :sleep(6s)], "timed out"),
+  )
+
+  with_tool(() => {
+    Exec.register("./bad", Script { steps })
+    define("m", [("a", passes(["x"]))])
+    result = run_command("-t 5s bad m")
+    expect result.exit_code == 2
+    expect result.stdout.starts_with("ERROR  bad: --list {why}\nDIFF   m: a\n")
+    expect result.stdout.contains("\n1 test: 0 ok, 1 with differences; 1 error\n")
+  })
+}
+
+test "names that are nearly the same are different tests, sorted by their bytes" {
+  names: List<Text> = ["é", "a 1", "a ", "a", "A", "--list", " a"]
+  with_tool(() => {
+    define("t/u/m", names.map(name => (name, passes([name]))))
+    expect run_command("-u t/u/m").exit_code == 0
+    expect read_file("snapshots/t/u/m.snap")
+      == names.reversed().map(name => "## {name} 1\n| {name}\n").join("\n")
+  })
+}
+
+test "a test gets five minutes unless it's told otherwise" {
+  (time, exit_code) = each((299s, 0), (301s, 1))
+  with_tool(() => {
+    define("m", [("a", Script { steps: [:sleep(time)] })])
+    expect start_command("m").wait_for_exit(10m) == exit_code
+  })
+}
+
+test "a run whose reader has gone stops with an error, and saves no unfinished module" {
+  with_tool(() => {
+    define("m", [("a", passes(["x"])), ("b", Script { steps: [snap("y"), :sleep(1m)] })])
+    process = start_command("-u -j2 m", has_piped_output: true)
+    process.close_output()
+    expect process.wait_for_exit(10s) == 2
+    expect process.stderr().starts_with("snaprun: stopped early: ")
+    expect read_file(file) is none
+  })
+}

@@ -58,6 +58,22 @@ test "a file that's damaged during the run is left as it is" {
   expect file_text() == "## a 1\n"
 }
 
+test "an update with nothing to change still makes the file outlast a power cut" {
+  io.make_folders("snapshots/t")
+  io.save(file_of("t/m"), "## a 1\n| x\n", durable: false)
+  tasks.cancel_when(
+    () => {
+      _ = open("t/m")
+      pass_with("a", "x")
+      expect not close("t/m")
+    },
+    () => serve(:update),
+  )
+
+  Disk.restart(each(0..10))
+  expect file_text() == "## a 1\n| x\n"
+}
+
 // Two callers may share a test, as its threads would, and two modules have a test of the same name.
 table Caller | module: Module | test: TestName {
   m_a        | "m"            | "a"

@@ -30,3 +30,10 @@ test "a child that hangs or can't start holds up nobody else" {
   expect endings(["hangs", "missing", "fails"], Limits { jobs: 2, timeout: 5s })
     == [(1, :not_runnable), (2, :exited(3)), (0, :timed_out)]
 }
+
+test "a child that ignores SIGTERM is killed a second after its timeout" {
+  Exec.register("./m", Script { steps: [:sleep(1h)], ignores_signals: true })
+  began = Clock.monotonic()
+  expect endings(["m"], Limits { jobs: 1, timeout: 5s }) == [(0, :timed_out)]
+  expect (Clock.monotonic() - began).seconds() == 6
+}

@@ -44,6 +44,9 @@ pub fn Tally.count(edit self, news: News, mode: Mode) {
   // Bad news fails the run, no later news undoes that, and nothing else fails it.
   claim (@exit_code() != 0) == ((old self).exit_code() != 0 or is_bad(news, mode))
 
+  // An error outranks a failure.
+  claim (@exit_code() == 2) == ((old self).exit_code() == 2 or news is :trouble(_, _, _))
+
   match news {
     :tested(tested) => match verdict(tested, mode) {
       :ok => @ok += 1

@@ -77,3 +77,11 @@ test "the summary counts each kind of result, and an error outranks a failure" {
   tally.count(:trouble("m", "no", Transcript.new()), :check)
   expect (tally.summary(), tally.exit_code()) == ("\n2 tests: 1 ok, 1 failed; 1 error\n", 2)
 }
+
+test "a failed test shows the last 64 KiB that it printed, and counts the rest" {
+  tail = "x".repeat(65_536)
+  expect describe(tested(:left_processes, [], "lost" + tail), :check)
+    == "FAIL   m: t (left a process running)\n  it printed, after 4 bytes more:\n    {tail}\n"
+}
+
+expect describe(:wrote("m\u{1b}"), :update) == "wrote  snapshots/m\\x1b.snap\n"

@@ -326,3 +326,12 @@ test "a run whose reader has gone stops with an error, and saves no unfinished m
     expect read_file(file) is none
   })
 }
+
+test "there's one job for each CPU unless it's told otherwise" {
+  with_tool(() => {
+    define("m", List.filled_by(2 * cores.count(), at => ("t{at}", Script { steps: [:sleep(1m)] })))
+    began = Clock.monotonic()
+    expect start_command("m").wait_for_exit(1h) == 0
+    expect (Clock.monotonic() - began).seconds() / 60 == 2
+  })
+}

@@ -40,3 +40,18 @@ test "$(wc -l < pids)" -eq 3
 for pid in $(cat pids); do
   if kill -0 "$pid" 2> /dev/null; then echo "process $pid outlived its test"; exit 1; fi
 done
+
+# A runner that's killed takes its tests with it, and writes nothing of theirs.
+write_module orphan waits <<'END'
+snapshot x
+echo $$ > pid
+exec sleep 60
+END
+
+"$PROGRAM" --update orphan > out &
+runner=$!
+timeout 30 sh -c 'until [ -s pid ]; do sleep 0.05; done'
+kill -KILL "$runner"
+timeout 30 sh -c 'while kill -0 "$(cat pid)" 2> /dev/null; do sleep 0.05; done' \
+  || { echo "a test outlived its runner"; exit 1; }
+test ! -e snapshots/orphan.snap

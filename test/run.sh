@@ -22,3 +22,17 @@ expect_text '    +after'
 
 expect_exit 2 t/missing
 expect_text "couldn't be run: no such file or folder"
+
+# Every byte arrives and is saved as it was sent, though it isn't valid UTF-8.
+write_module binary bytes <<'END'
+printf '\036snapshot 256\n'; cat content; printf '\036'
+END
+
+for byte in $(seq 0 255); do printf "\\$(printf %o "$byte")"; done > content
+expect_exit 0 --update binary
+{ printf '## bytes 1\n| '; head -c 11 content; printf '| '; tail -c +12 content; echo; } | cmp - snapshots/binary.snap
+expect_exit 0 binary
+
+{ head -c 255 content; printf '\376'; } > changed
+mv changed content
+expect_exit 1 binary

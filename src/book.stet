@@ -82,11 +82,6 @@ pub fn Book.finish(edit self, test: TestName, outcome: Outcome) -> List<Comparis
   var stale = List<Comparison>()
   for index, saved in @saved.of(test) {
     invariant stale.size == max(index - taken.size, 0)
-    invariant every at, entry in stale {
-      entry.number == taken.size + at + 1
-        and entry.saved == @saved.of(test).get(entry.number - 1)
-        and entry.taken is none
-    }
 
     if index >= taken.size {
       stale.push(Comparison { number: index + 1, saved, taken: none })

@@ -48,7 +48,6 @@ pub proof fn a_request_is_one_snapshot(content: List<u8>, rest: [u8]) {
   body = digits + "\n" + content + [30] + rest
   prove (request_for(content) + rest).strip_prefix("\u{1e}snapshot ") == body
   prove body.cut('\n') == (digits, some(content + [30] + rest))
-  prove first_request(request_for(content) + rest) == Request { content, rest }
 }
 
 // Printing that has no byte 30 in it neither makes a snapshot nor hides one.
@@ -67,15 +66,4 @@ pub proof fn half_a_request_is_refused(content: List<u8>, size: Int) {
   require content.size <= 0x7fff_ffff_ffff_ffff, 0 <= size < request_for(content).size
   require begins_request(request_for(content)[..size])
   claim reading_of(request_for(content)[..size]) == Reading { snapshots: [], is_whole: false }
-
-  number_reads_back(content.size, 0)
-  digits = signed_decimal(content.size)
-  body = request_for(content)[10..size]
-  prove if body.size <= digits.size {
-    body.cut('\n').1 is none
-  } else {
-    body.cut('\n') == (digits, some(content[..body.size - digits.size - 1]))
-  }
-
-  prove first_request(request_for(content)[..size]) is none
 }

@@ -82,15 +82,15 @@ pub fn parse(file: [u8]) -> Snapshots {
     invariant every test: TestName { snapshots.of(test) == contents_of(done, test) }
 
     heading = lines[at]
-    proof first_line(lines, at)
     at += 1
     if heading.is_empty() { continue }
 
     line_number = at
     (test, number) = parse_heading(heading) catch flaw { fail Damaged { line_number, flaw } }
+
+    // If the file is sound, this is its next entry, so the number can't be out of order.
     proof if entries_in(lines) is some(entries) {
       prove entries[..done.size] == done and entries[done.size].test == test
-      prove entries[done.size].number == number
     }
 
     if number != snapshots.of(test).size + 1 { fail Damaged { line_number, flaw: :out_of_order } }

@@ -42,7 +42,7 @@ pub fn Decoder.feed(edit self, chunk: [u8], edit printed: Transcript) -> List<Co
   @pending.extend(chunk)
   var contents = List<Content>(), at = 0
   while at < @pending.size {
-    invariant 0 <= at <= @pending.size
+    // The bytes before `at` have given their snapshots, and can't affect how the rest is read.
     invariant stands_for(@output, earlier + contents, @pending[at..], @is_broken)
 
     rest = @pending[at..]

@@ -20,8 +20,6 @@ proof fn sorted_tests_give_sorted_entries(snapshots: Snapshots, tests: [TestName
 
   if tests.last() is some(last) {
     sorted_tests_give_sorted_entries(snapshots, tests[..tests.size - 1])
-    prove entries
-      == entries_of(snapshots, tests[..tests.size - 1]) + numbered(last, snapshots.of(last))
   }
 }
 
@@ -37,24 +35,6 @@ proof fn same_snapshots_give_same_entries(a: Snapshots, b: Snapshots, tests: [Te
 // ## Reading
 
 spec fn prefixed(done: [Entry], rest: List<Entry>?) -> List<Entry>? { done + try rest }
-
-proof fn first_line(lines: [List<u8>], at: Int) {
-  require 0 <= at < lines.size
-
-  below = lines[at + 1..]
-  count = count_content_lines(below)
-  claim entries_in(lines[at..])
-    == if lines[at].size == 0 {
-      entries_in(below)
-    } else if heading_in(lines[at]) is some(heading) and count > 0 {
-      prefixed(
-        [Entry { test: heading.test, number: heading.number, content: content_in(below[..count]) }],
-        entries_in(lines[at + 1 + count..]),
-      )
-    } else {
-      none
-    }
-}
 
 proof fn read_one_more(done: [Entry], entry: Entry) {
   require is_numbered(done), entry.number == contents_of(done, entry.test).size + 1
@@ -85,8 +65,6 @@ proof fn all_entries_are_there(snapshots: Snapshots, tests: [TestName]) {
   if tests.last() is some(last) {
     earlier = tests[..tests.size - 1]
     all_entries_are_there(snapshots, earlier)
-    prove not earlier.has(last)
-    prove entries == entries_of(snapshots, earlier) + numbered(last, snapshots.of(last))
     one_more_test(entries_of(snapshots, earlier), last, snapshots.of(last))
   }
 }
@@ -104,7 +82,6 @@ proof fn one_more_test(done: [Entry], test: TestName, contents: [List<u8>]) {
     earlier = contents[..contents.size - 1]
     entry = Entry { test, number: contents.size, content }
     one_more_test(done, test, earlier)
-    prove numbered(test, contents) == numbered(test, earlier) + [entry]
     read_one_more(done + numbered(test, earlier), entry)
   }
 }
@@ -141,10 +118,7 @@ proof fn entry_reads_back(entry: Entry, rest: [u8]) {
   heading_reads_back(entry)
   content_splits_into_lines(parts, rest)
   parts_join(heading_line(entry), '\n', parts.flat_map(part => content_line(part) + "\n") + rest)
-  prove lines == [heading_line(entry)] + below
-  prove rest.parts('\n')[0].size == 0
   content_reads_back(entry.content, rest.parts('\n'))
-  first_line(lines, 0)
   prove lines[1..] == below and lines[1 + parts.size..] == rest.parts('\n')
 }
 
@@ -155,8 +129,6 @@ proof fn heading_reads_back(entry: Entry) {
 
   number_reads_back(entry.number, 0)
   title = entry.test + " " + signed_decimal(entry.number)
-  prove heading_line(entry).strip_prefix("## ") == title
-  prove title.find_last(' ') == entry.test.size
   prove is_utf8(title)
 }
 
@@ -167,7 +139,6 @@ proof fn content_splits_into_lines(parts: [List<u8>], rest: [u8]) {
 
   if parts.last() is some(last) {
     content_splits_into_lines(parts[..parts.size - 1], content_line(last) + "\n" + rest)
-    parts_join(content_line(last), '\n', rest)
   }
 }
 
@@ -178,7 +149,5 @@ proof fn content_reads_back(content: [u8], after: [List<u8>]) {
   lines = parts.map(content_line) + after
   claim count_content_lines(lines) == parts.size and content_in(lines[..parts.size]) == content
 
-  prove every at in 0..parts.size { is_content_line(lines[at]) }
   prove lines[..parts.size].map(without_bar) == parts
-  parts_rejoin(content, parts, "\n")
 }

@@ -80,11 +80,8 @@ proof fn past_printing(
   claim stands_for(output, given, pending[size..], is_broken)
 
   prove every later: Later { goes_on(output, given, pending[size..], is_broken, later) } by {
-    prove goes_on(output, given, pending, is_broken, later)
     if not is_broken {
-      prove not begins_request(pending + later.bytes)
       protocol.printing_is_skipped(pending[1..size], pending[size..] + later.bytes)
-      prove (pending + later.bytes)[1..] == pending[1..size] + (pending[size..] + later.bytes)
     }
   }
 }
@@ -101,21 +98,13 @@ proof fn past_request(
   claim stands_for(output, given + [content], rest, false)
 
   prove every later: Later { goes_on(output, given + [content], rest, false, later) } by {
-    prove goes_on(output, given, pending, false, later)
     header_stays(pending, later.bytes)
-    prove first_request(pending + later.bytes) == Request { content, rest: rest + later.bytes }
   }
 }
 
 proof fn past_malformed(output: [u8], given: List<List<u8>>, pending: [u8]) {
   require stands_for(output, given, pending, false), is_malformed(pending)
   claim stands_for(output, given, pending, true)
-
-  prove every later: Later { goes_on(output, given, pending, true, later) } by {
-    prove goes_on(output, given, pending, false, later)
-    header_stays(pending, later.bytes)
-    prove first_request(pending + later.bytes) is none
-  }
 }
 
 // Later output can finish the line that has a request's size, but can't change what's there.

@@ -213,6 +213,9 @@ fn rewrite(module: Module, book: Book) {
       }
     }
 
+    // The bytes are `render`'s, so they're sorted even if the old file wasn't.
+    claim if succeeds { last snap_file.render returned bytes and result == bytes }
+
     snap_file.render(book.applied_to(snap_file.parse(current else [])))
   })
 }

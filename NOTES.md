@@ -22,6 +22,8 @@
 ## Other rules
 - A test also fails if it sends a malformed request, or if a process that it started is still running
   a second after it exits, since some of its snapshots may then be missing. That process is stopped.
+- A request begins once all of byte 30 and `snapshot ` has come, and anything less is only printing.
+  Its size has at most 19 digits. A request on standard error is only printing too.
 - A test that times out gets SIGTERM, and SIGKILL a second later. It has failed even if it then exits
   with 0. The timeout also applies to `--list`.
 - Tests run in the runner's working folder, with its environment and no input.
@@ -35,3 +37,5 @@
 - Snapshots are compared byte for byte. The report shows control characters and invalid UTF-8 as `\x1b`.
 - Results are printed as tests end, so their order can vary. A failed test shows its first ten
   differences, and the last 64 KiB that it printed.
+- If the report can't be written, as after `| head`, the run is interrupted and exits with 2.
+- A test that can't be started has failed, as when `--jobs` is more than the limit on open files allows.

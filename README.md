@@ -46,31 +46,62 @@ call and the content:
 
 ## What's proved
 
-These are about the owner's rules, given the snapshots and the endings that it's told of.
+Each of these holds for every input. src/protocol.stet says what a test's output means, and
+src/layout.stet what a file's bytes mean.
 
+From a test to the owner:
+
+- If a module's list is accepted, its tests are just the list's non-empty lines, with no name twice.
+- The snapshots that are picked out of a test's output are exactly its well formed requests, up to
+  any malformed one, wherever the reads happen to end. Any content arrives as it was sent, even an
+  empty one, and half a request gives none.
+- Each is passed on once, in order, and each reply that shows a difference is kept for the report.
+- A test counts as passed just when it exited with 0 in time, its output was read to the end, and no
+  request in that output was malformed or cut short.
+
+In the owner, for the requests that it gets:
+
+- A request acts on its own module's snapshots, and on no other's.
 - A snapshot's number is one more than the count of its own test's earlier ones. No other test's
-  calls affect it, and it's paired with the saved entry of that number.
-- An update gives a test that passed exactly the snapshots that it took. Every other test keeps
-  exactly the entries that it had, so nothing is written or removed for one that didn't pass.
-- A test counts as passed just when it exited with 0 in time, its output was read to the end, and its
-  requests were found to be well formed.
-- The same snapshots give the same bytes, in whatever order they arrived, and the test names that a
-  file is written from are sorted.
-- In check mode the owner changes no file. The compiler also checks that no other module uses files.
-- The tally gives exit code 0 just when it has counted no failed test, no error, and no difference
-  that wasn't accepted.
+  calls affect it, and it's compared with the saved entry of that number, byte for byte.
+- A test that passed has no difference and no stale entry just when it took exactly its saved
+  snapshots. Its result lists every stale entry, after the other differences.
+- The list of tests that have entries but aren't listed has all of them, and no others.
+
+In the files:
+
+- A file is read in full, or else refused as damaged. Only one that's missing counts as empty.
+- The bytes that an update saves give a test that passed exactly the snapshots that it took. Every
+  other test keeps exactly the entries that the file had, so nothing is written or removed for one
+  that didn't pass.
+- Those bytes have the layout that's shown above, are sorted by test name and then by number, and
+  read back as they were written. They don't depend on the order in which the snapshots arrived.
+- Without `--update`, the runner changes no file. With it, closing a module rewrites its file just
+  when a test that passed has changed, or else gives an error. The compiler also checks that only
+  the owner's module uses files. What the tests themselves do to files is up to them.
+
+The tally gives exit code 0 just when it has counted no failed test, no error, and no difference
+that wasn't accepted, and 2 just when it has counted an error.
+
+The proofs take Stet's libraries as given, including how they say that a process ended. They don't
+show that a run ends, or that it never panics.
 
 ## What's only tested
 
-- Picking requests out of a test's output, and passing them, the endings and the options on to the
-  owner and the tally. Whole runs are compared with a model, at 1, 2 and 32 workers.
-- That the owner applies those rules to the right module, finds the pairs that differ, and saves the
-  result.
+- The code that joins those parts: starting each listed test, giving each read of output and each
+  ending to the right test, carrying requests and replies through the mailbox, closing a module
+  after its last test, and passing every result on to the report and the tally. The files, the
+  report and the exit code of whole runs are compared with a model, at 1, 2 and 32 workers.
+- The report's text, including the diffs and what a failed test printed.
 - That calls from several tasks at once match some sequential order.
-- That a file's entries are written in order, that it reads back as it was written, and the diffs.
+- Which file a module's name leads to, and that a valid list of tests is accepted.
 - That a file is the old one or the new one after a kill, a power cut or a disk error, and that
   runners which update one file at once keep each other's entries.
-- Real crashes, timeouts and leftover processes, a 20 MB snapshot, and 100,000 in one test.
+- The limits on jobs and time, and their defaults.
+- Real crashes, timeouts and leftover processes, a runner that's killed, binary content, a 20 MB
+  snapshot, and 100,000 in one test.
+
+The options, and the names of modules and tests, are checked at run time, as they're read.
 
 Starting a test costs about 2 ms. Snapshots have no size limit and are held in memory until their
 module ends, so a test that takes them in an endless loop uses more and more until it times out.

@@ -335,3 +335,19 @@ test "there's one job for each CPU unless it's told otherwise" {
     expect (Clock.monotonic() - began).seconds() / 60 == 2
   })
 }
+
+test "a slow save of one module doesn't change which tests of another are in time" {
+  big = "x".repeat(600_000)
+  with_tool(() => {
+    define("m", [("a", passes(["x"]))])
+    define("n", [
+      ("big", Script { steps: [:sleep(500ms), snap(big)] }),
+      ("slow", Script { steps: [:sleep(3s), snap("late")] }),
+    ])
+    scenarios.set_disk_fault(:slow(5s))
+    process = start_command("-u -t 2s -j {each(1, 3)} m n")
+    expect process.wait_for_exit(10m) == 1
+    expect process.stdout().contains("accept n: big (1 new)\nFAIL   n: slow (timed out)\n")
+    expect read_file("snapshots/n.snap") == "## big 1\n| {big}\n"
+  })
+}

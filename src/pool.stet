@@ -16,8 +16,8 @@ pub data Canceled {}
 const grace = 1s
 
 // Starts the launches in order. `handle` gets each one's output and then its exit, keyed by its
-// index. No child is read while `handle` runs, so it mustn't wait for long.
-pub fn run<E>(launches: [Launch], limits: Limits, handle: fn(take Event<Int>) fails E) {
+// index. No child is read or timed while `handle` runs, so it can't be one that waits.
+pub fn run<E>(launches: [Launch], limits: Limits, handle: nonblocking fn(take Event<Int>) fails E) {
   var running = Children<Int>.new(max_queued_bytes: 0), started = 0, ended = 0
   while ended < launches.size {
     if tasks.is_canceled() { fail Canceled {} }

@@ -11,7 +11,11 @@ pub data Listing { module: Module, tests: List<TestName> }
 type BadList = empty | bad_name(line_number: Int) | repeated(TestName)
 
 // Returns the modules that listed their tests, in order, and tells of each one that didn't.
-pub fn list_tests(modules: [Module], limits: Limits, tell: fn(take News)) -> List<Listing> {
+pub fn list_tests(
+  modules: [Module],
+  limits: Limits,
+  tell: nonblocking fn(take News),
+) -> List<Listing> {
   var outputs = List.filled(modules.size, List<u8>())
   var errors = List.filled(modules.size, Transcript.new())
   var listings = List<Listing?>.filled(modules.size, none)

@@ -48,13 +48,20 @@ fn modules_of(paths: [Text]) -> List<Module> {
   modules.keys()
 }
 
+shared port Reports = Queue<News> { handle }
+
+fn news(take request: queue.Request<News>) -> queue.Response<News> { Reports.handle(request) }
+
 // The report has a task of its own, and a queue that never fills. Otherwise a slow reader, such as
 // a pager, would stop the runner from reading the tests' output, and they would time out.
 fn run(modules: [Module], mode: Mode, limits: Limits) -> u8 {
-  Queue<News>.new(Size.max_items()).with_handle(news => {
+  with Reports = Queue<News>.new(Size.max_items()) {
     (_, exit_code) = tasks.all(
       () => {
-        runner.run(modules, mode, limits, item => { _ = queue.put(news, item) })
+        runner.run(modules, mode, limits, item => {
+          if not queue.try_put(news, item) { panic("the queue is open, and never fills") }
+        })
+
         queue.close(news)
       },
       () => {
@@ -70,7 +77,7 @@ fn run(modules: [Module], mode: Mode, limits: Limits) -> u8 {
     )
 
     exit_code
-  })
+  }
 }
 
 fn main() -> u8 {

@@ -1,21 +1,18 @@
 // Runs every test in a process of its own, and passes each snapshot request on to the owner.
-import exec
+import queue { Queue }
 import tasks
 import server/mailbox
 import ./book { Comparison }
 import ./listing { Listing }
 import ./module { Module }
-import ./outcome
 import ./owner { FileTrouble, Inbox, Mode, Test }
-import ./pool { Launch, Limits }
-import ./protocol { reading_of }
+import ./pool { Limits }
 import ./report { News, Tested }
-import ./snapshots { TestName }
-import ./stream { Decoder }
+import ./snapshots { Content, TestName }
 import ./transcript { Transcript }
+import ./watcher { Ended, Notice }
 
-// `tell` is called between reads of the tests' output, so it mustn't wait.
-pub fn run(modules: [Module], mode: Mode, limits: Limits, tell: fn(take News)) {
+pub fn run(modules: [Module], mode: Mode, limits: Limits, tell: nonblocking fn(take News)) {
   with Inbox = mailbox.new() {
     tasks.cancel_when(
       () => run_tests(open_files(listing.list_tests(modules, limits, tell), tell), limits, tell),
@@ -55,67 +52,76 @@ fn unlisted_news(listed: Listing, saved_tests: [TestName]) -> News? {
   if unlisted.is_empty() { none } else { :unlisted(listed.module, unlisted) }
 }
 
-// What has come from a test that's still running.
-type Progress {
-  decoder: Decoder = Decoder.new(),
-  printed: Transcript = Transcript.new(),
-  differences: List<Comparison> = [],
+// The owner may take a long time to answer, as when it's saving a file. So the tests are watched by
+// a task of their own, which never waits for the owner.
+fn run_tests(tests: [Test], limits: Limits, tell: fn(take News)) {
+  with Notices = Queue<Notice>.new(Size.max_items()) {
+    _ = tasks.all(
+      () => relay(tests, tell),
+      () => {
+        watcher.watch(tests, limits, notice => {
+          if not queue.try_put(notices, notice) { panic("the queue is open, and never fills") }
+        })
+
+        queue.close(notices)
+      },
+    )
+  }
 }
 
-fn run_tests(tests: [Test], limits: Limits, tell: fn(take News)) {
-  var unfinished = Map<Module, Int>(), running = Map<Int, Progress>()
+shared port Notices = Queue<Notice> { handle }
+
+fn notices(take request: queue.Request<Notice>) -> queue.Response<Notice> {
+  Notices.handle(request)
+}
+
+// Passes each notice on to the owner, and closes a module's file after its last test.
+fn relay(tests: [Test], tell: fn(take News)) {
+  var unfinished = Map<Module, Int>(), differences = Map<Test, List<Comparison>>()
   for test in tests { unfinished.increment(test.module) }
 
-  launches = tests.map(test => Launch { module: test.module, arguments: ["--run", test.name] })
-  pool.run(launches, limits, event => match event {
-    :output(index, bytes) =>
-      running.get_or_insert(index, Progress {}).take_output(tests[index], bytes)
-    :error(index, bytes) => running.get_or_insert(index, Progress {}).printed.add(bytes)
-    :writable(_) => panic("a test has no input")
-    :exited(index, ending) => {
-      test = tests[index]
-      tell(:tested(finish(running.swap_remove(index) else Progress {}, test, ending)))
-      unfinished[test.module] -= 1
-      if unfinished[test.module] == 0 { close_file(test.module, tell) }
+  while queue.pop(notices) is :ok(notice) {
+    match take notice {
+      :took(test, contents) => differences.get_or_insert(test, []).append(record(test, contents))
+      :ended(test, ended) => {
+        tell(:tested(finish(test, ended, differences.swap_remove(test) else [])))
+        unfinished[test.module] -= 1
+        if unfinished[test.module] == 0 { close_file(test.module, tell) }
+      }
     }
-  })
+  }
 }
 
-fn Progress.take_output(edit self, test: Test, bytes: [u8]) {
-  // The owner gets each snapshot that these bytes complete, once and in order, as this test's.
-  spec earlier = reading_of(old @decoder.output).snapshots
-  spec all = reading_of(old @decoder.output + bytes).snapshots
-  claim @decoder.output == old @decoder.output + bytes
+// Returns the snapshots that differ from their saved ones.
+fn record(test: Test, contents: [Content]) -> List<Comparison> {
+  // The owner gets each snapshot, once and in order, as this test's.
   claim before owner.record(whose, content) {
-    whose == test and all.get(earlier.size + owner.record.calls.size) == content
+    whose == test and contents.get(owner.record.calls.size) == content
   }
 
-  claim if succeeds { earlier.size + owner.record.calls.size == all.size }
+  claim if succeeds { owner.record.calls.size == contents.size }
 
   // Each one that differs is kept for the report.
   claim if succeeds {
-    @differences == old @differences + owner.record.calls.flat_map(call => if_differs(call.result))
+    result == owner.record.calls.flat_map(call => if_differs(call.result))
   }
 
-  for content in take @decoder.feed(bytes, edit @printed) {
+  var differences = List<Comparison>()
+  for content in contents {
     comparison = owner.record(test, content)
-    if comparison.differs() { @differences.push(comparison) }
+    if comparison.differs() { differences.push(comparison) }
   }
+
+  differences
 }
 
 spec fn if_differs(reply: Comparison?) -> List<Comparison> {
   if reply is some(one) and one.saved != one.taken { [one] } else { [] }
 }
 
-fn finish(take progress: Progress, test: Test, run: exec.RunResult) -> Tested {
-  // The owner is told that the test passed just when it ended well, with no request cut short.
-  claim before owner.finish(whose, ending) {
-    whose == test
-      and (ending is :passed)
-        == (run.status is :exited(0)
-          and run.complete
-          and reading_of(progress.decoder.output).is_whole)
-  }
+fn finish(test: Test, take ended: Ended, take differences: List<Comparison>) -> Tested {
+  // The owner is told how the test ended.
+  claim before owner.finish(whose, ending) { whose == test and ending == ended.outcome }
 
   // The report gets that same ending, every difference and every stale entry.
   claim if succeeds {
@@ -123,18 +129,11 @@ fn finish(take progress: Progress, test: Test, run: exec.RunResult) -> Tested {
       and owner.finish.calls.size == 1
       and last owner.finish(_, ending) returned stale
       and result.outcome == ending
-      and result.differences == progress.differences + stale
+      and result.differences == differences + stale
   }
 
-  is_stream_whole = progress.decoder.finish(edit progress.printed)
-  ending = outcome.of(run, is_stream_whole)
-  stale = owner.finish(test, ending)
-  Tested {
-    test,
-    outcome: ending,
-    differences: progress.differences + stale,
-    printed: progress.printed,
-  }
+  stale = owner.finish(test, ended.outcome)
+  Tested { test, outcome: ended.outcome, differences: differences + stale, printed: ended.printed }
 }
 
 fn close_file(module: Module, tell: fn(take News)) {

@@ -68,7 +68,10 @@ fn run(modules: [Module], mode: Mode, limits: Limits) -> u8 {
         var tally = Tally.new()
         while queue.pop(news) is :ok(item) {
           tally.count(item, mode)
-          io.write_stdout(report.describe(item, mode))
+
+          // A large diff takes seconds, during which no test would be read or timed on this core.
+          text = cores.compute(() => report.describe(item, mode)) else break
+          io.write_stdout(text)
         }
 
         if not tasks.is_canceled() { io.write_stdout(tally.summary()) }

@@ -351,3 +351,18 @@ test "a slow save of one module doesn't change which tests of another are in tim
     expect read_file("snapshots/n.snap") == "## big 1\n| {big}\n"
   })
 }
+
+test "an update doesn't undo what another has accepted since it began" {
+  with_tool(() => {
+    write_file(file, "## a 1\n| old\n\n## b 1\n| old\n")
+    define("m", [("a", passes(["old"])), ("b", Script { steps: [snap("new"), :sleep(1m)] })])
+    slow = start_command("-u -j2 m")
+    scenarios.wait(1s)
+
+    define("m", [("a", passes(["new"])), ("b", passes(["old"]))])
+    expect run_command("-u m").exit_code == 0
+    expect slow.wait_for_exit(2m) == 0
+    expect slow.stdout().starts_with("ok     m: a\naccept m: b (1 changed)\n")
+    expect read_file(file) == "## a 1\n| new\n\n## b 1\n| new\n"
+  })
+}

@@ -213,6 +213,15 @@ fn rewrite(module: Module, book: Book) {
       }
     }
 
+    // Whoever wrote what the file has for a test, it stays unless this run found a difference
+    // there.
+    claim if succeeds {
+      every test: TestName {
+        saved_in(result, test) == saved_in(current else [], test)
+          or (book.passed.get(test) is some(taken) and taken != book.saved.of(test))
+      }
+    }
+
     // The bytes are `render`'s, so they're sorted even if the old file wasn't.
     claim if succeeds { last snap_file.render returned bytes and result == bytes }
 

@@ -33,6 +33,8 @@
 - A MODULE can't be an absolute path or contain `..`. One that's named twice runs once.
 - A module's file is written once, when its last test has ended, and only if an entry changed. So an
   interrupted run saves nothing for its unfinished modules, even for tests that it showed as `accept`.
+- An update writes only the tests that it shows as `accept`. Every other test keeps what the file has
+  by then, even if someone changed that during the run.
 - A file whose last entry is removed stays, empty.
 - Snapshots are compared byte for byte. The report shows control characters and invalid UTF-8 as `\x1b`.
 - Results are printed as tests end, so their order can vary. A failed test shows its first ten

@@ -100,10 +100,11 @@ pub fn Book.has_changes(self) -> Bool {
 }
 
 // Returns what a file that now holds `current` should hold after this run. That may not be `saved`
-// any more, since someone else may have written the file meanwhile.
+// any more, since someone else may have written the file meanwhile. So a test that took just its
+// saved snapshots isn't written back.
 pub fn Book.applied_to(self, current: Snapshots) -> Snapshots {
   claim every test: TestName {
-    if @passed.get(test) is some(taken) {
+    if @passed.get(test) is some(taken) and taken != @saved.of(test) {
       result.of(test) == taken
     } else {
       result.of(test) == current.of(test)
@@ -111,7 +112,10 @@ pub fn Book.applied_to(self, current: Snapshots) -> Snapshots {
   }
 
   var updated = copy current
-  for test, taken in @passed { updated.set(test, taken) }
+  for test, taken in @passed {
+    if taken != @saved.of(test) { updated.set(test, taken) }
+  }
+
   updated
 }
 

@@ -205,11 +205,14 @@ fn rewrite(module: Module, book: Book) {
   (parent, name) = module.cut_last('/')
   io.make_folders(if name is none { "snapshots" } else { in_snapshots(parent) })
   io.update(file_of(module), current => {
-    // A test that passed gets just what it took, and any other keeps what the file has for it.
     claim succeeds == is_sound(current else [])
+
+    // A test that passed gets just what it took, if that isn't what the run began with.
     claim if succeeds {
       is_sound(result) and every test: TestName {
-        saved_in(result, test) == (book.passed.get(test) else saved_in(current else [], test))
+        if book.passed.get(test) is some(taken) and taken != book.saved.of(test) {
+          saved_in(result, test) == taken
+        }
       }
     }
 

@@ -36,3 +36,12 @@ expect_exit 0 binary
 { head -c 255 content; printf '\376'; } > changed
 mv changed content
 expect_exit 1 binary
+
+# A test is run under the name that it listed, even with U+10FE80, which in a Stet argument stands
+# for the byte 0x80.
+export NAME="$(printf 'a\364\217\272\200')"
+write_module named '$NAME' <<'END'
+test "$2" = "$NAME"
+END
+
+expect_exit 0 named

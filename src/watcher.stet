@@ -1,5 +1,6 @@
 // Runs tests, reads their output, and says which snapshots each one took and how it ended.
 import exec
+import system
 import ./outcome { Outcome }
 import ./owner { Test }
 import ./pool { Launch, Limits }
@@ -15,7 +16,7 @@ pub data Ended { outcome: Outcome, printed: Transcript }
 
 pub fn watch(tests: [Test], limits: Limits, notify: nonblocking fn(take Notice)) {
   var running = Map<Int, Progress>()
-  launches = tests.map(test => Launch { module: test.module, arguments: ["--run", test.name] })
+  launches = tests.map(test => launch_of(test))
   pool.run(launches, limits, event => match event {
     :output(index, bytes) => {
       contents = running.get_or_insert(index, Progress {}).take_output(bytes)
@@ -26,6 +27,12 @@ pub fn watch(tests: [Test], limits: Limits, notify: nonblocking fn(take Notice))
     :exited(index, run) =>
       notify(:ended(tests[index], finish(running.swap_remove(index) else Progress {}, run)))
   })
+}
+
+// In an argument, a few characters stand for bytes that aren't UTF-8, so a name's have to be
+// escaped.
+fn launch_of(test: Test) -> Launch {
+  Launch { module: test.module, arguments: ["--run", system.decode_file_name(test.name)] }
 }
 
 // What has come from a test that's still running.

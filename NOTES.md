@@ -9,6 +9,10 @@
   names them, for someone to delete by hand.
 - **Does a stale entry fail a run without `--update`?** Here it does, and so does a snapshot that has
   no entry yet. So a run that passes is one after which `--update` would change nothing.
+- **What if two updates at once accept different snapshots for one test?** The one that writes last
+  wins, as if it had run later, and neither is told. It could give an error instead.
+
+REVIEWS.md lists more cases for the owner to decide.
 
 ## Rules that must always hold
 1. My test's snapshots are numbered 1, 2, 3 in the order of its own calls, whatever other tests do.
@@ -18,6 +22,7 @@
 4. I lose an entry only if the test that owned it passed without taking it.
 5. Without `--update` no file changes, and every difference is reported and fails the run.
 6. No two writers race on a file: it's never half written, and no accepted snapshot is lost.
+7. Whether my test is in time doesn't depend on another's diff, or on a wait to save a file.
 
 ## Other rules
 - A test also fails if it sends a malformed request, or if a process that it started is still running
@@ -26,7 +31,8 @@
   Its size has at most 19 digits. A request on standard error is only printing too.
 - A test that times out gets SIGTERM, and SIGKILL a second later. It has failed even if it then exits
   with 0. The timeout also applies to `--list`.
-- Tests run in the runner's working folder, with its environment and no input.
+- Tests run in the runner's working folder, with no input. They get its environment, except for
+  variables that begin with `STET_`.
 - A test's name is UTF-8 with no ASCII control characters. Names are sorted by their bytes.
 - A module that lists no tests, or a name twice, is an error. So is one whose snapshot file is damaged,
   even with `--update`, since a rewrite could lose entries. The other modules still run.
@@ -35,6 +41,8 @@
   interrupted run saves nothing for its unfinished modules, even for tests that it showed as `accept`.
 - An update writes only the tests that it shows as `accept`. Every other test keeps what the file has
   by then, even if someone changed that during the run.
+- A snapshot file that's a symbolic link is never rewritten, and one that leads out of snapshots/
+  isn't read. Both are errors. The folder itself may be a link.
 - A file whose last entry is removed stays, empty.
 - Snapshots are compared byte for byte. The report shows control characters and invalid UTF-8 as `\x1b`.
 - Results are printed as tests end, so their order can vary. A failed test shows its first ten

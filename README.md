@@ -55,9 +55,11 @@ From a test to the owner:
 - The snapshots that are picked out of a test's output are exactly its well formed requests, up to
   any malformed one, wherever the reads happen to end. Any content arrives as it was sent, even an
   empty one, and half a request gives none.
-- Each is passed on once, in order, and each reply that shows a difference is kept for the report.
-- A test counts as passed just when it exited with 0 in time, its output was read to the end, and no
-  request in that output was malformed or cut short.
+- The snapshots that are taken off the queue between the tests and the owner each reach the owner
+  once, in order. Every one that it says is different is returned for the report.
+- A test counts as passed just when it exited with 0 before the runner stopped it, its output was
+  read to the end, and no request in that output was malformed or cut short. That a late test is
+  stopped is only tested, though the compiler checks that timing tests never waits for the owner.
 
 In the owner, for the requests that it gets:
 
@@ -71,9 +73,9 @@ In the owner, for the requests that it gets:
 In the files:
 
 - A file is read in full, or else refused as damaged. Only one that's missing counts as empty.
-- The bytes that an update saves give a test that passed exactly the snapshots that it took. Every
-  other test keeps exactly the entries that the file had, so nothing is written or removed for one
-  that didn't pass.
+- The bytes that an update saves give a test that passed with a difference exactly the snapshots
+  that it took. Every other test keeps exactly the entries that the file has by then. So nothing is
+  written or removed for one that didn't pass, or for one that was shown as `ok`.
 - Those bytes have the layout that's shown above, are sorted by test name and then by number, and
   read back as they were written. They don't depend on the order in which the snapshots arrived.
 - Without `--update`, the runner changes no file. With it, closing a module rewrites its file just
@@ -89,15 +91,17 @@ show that a run ends, or that it never panics.
 ## What's only tested
 
 - The code that joins those parts: starting each listed test, giving each read of output and each
-  ending to the right test, carrying requests and replies through the mailbox, closing a module
-  after its last test, and passing every result on to the report and the tally. The files, the
-  report and the exit code of whole runs are compared with a model, at 1, 2 and 32 workers.
+  ending to the right test, carrying them through the queue and the mailbox, gathering a test's
+  differences, closing a module after its last test, and passing every result on to the report and
+  the tally. The files, the report and the exit code of whole runs are compared with a model, at 1,
+  2 and 32 workers.
 - The report's text, including the diffs and what a failed test printed.
 - That calls from several tasks at once match some sequential order.
 - Which file a module's name leads to, and that a valid list of tests is accepted.
 - That a file is the old one or the new one after a kill, a power cut or a disk error, and that
   runners which update one file at once keep each other's entries.
-- The limits on jobs and time, and their defaults.
+- The limits on jobs and time, their defaults, and that a slow sync or a long diff changes no other
+  test's result.
 - Real crashes, timeouts and leftover processes, a runner that's killed, binary content, a 20 MB
   snapshot, and 100,000 in one test.
 
